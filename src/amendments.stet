@@ -24,6 +24,14 @@ pub fn Change.bylaw(self) -> Str {
   }
 }
 
+pub fn Change.clause(self) -> read Label {
+  match self {
+    :replace(change) => change.clause
+    :insert(change) => change.clause
+    :renumber(change) => change.clause
+  }
+}
+
 // Returns the amendments that have taken effect by `day`, in the order that they apply. Those that
 // tie on both dates stay in the order given.
 pub fn in_force(published: [Amendment], day: Date) -> List<Amendment> {
