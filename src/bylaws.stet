@@ -1,6 +1,7 @@
 // One bylaw, and what a single change does to it.
 import json { Json }
 import time { Date }
+import unicode
 import ./amendments { Change, Words }
 import ./numbers { Label, Number }
 
@@ -19,6 +20,14 @@ pub Clause is Json {
 }
 
 pub fn Clause.is_flagged(self) -> Bool { @history.any(event => event.problem is not none) }
+
+// An article's first line may say in parentheses what it's about, as in （使用の申請）.
+pub fn Clause.caption(self) -> Str? {
+  line = unicode.trim(@text.cut('\n').0)
+  is_caption = (line.starts_with("（") and line.ends_with("）"))
+    or (line.starts_with("(") and line.ends_with(")"))
+  if is_caption { line } else { none }
+}
 
 // A new clause goes at the end of `clauses`, so a position identifies a clause through any
 // renumbering.

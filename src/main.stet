@@ -1,3 +1,4 @@
+// stamps report PHRASES [--on DATE]
 // stamps text [TITLE] [--on DATE]
 //
 // BYLAWS_URL and AMENDMENTS_URL say where the two servers are.
@@ -5,7 +6,10 @@ import cli
 import io
 import settings
 import time { Date }
+import ./phrases
+import ./reports
 import ./servers
+import ./surveys
 import ./towns { Town }
 
 // Rebuilds a town's bylaws from the servers at BYLAWS_URL and AMENDMENTS_URL.
@@ -15,15 +19,17 @@ data Options {
 }
 
 type Command =
-  | text(title: Text?)  // print the rebuilt text of one bylaw, or of all
+  | report(phrases: cli.File)  // list the clauses that demand a seal, by the phrases in a file
+  | text(title: Text?)         // print the rebuilt text of one bylaw, or of all
 
 Options is cli.Cli { on as "--on DATE", command as "COMMAND" }
 
-table Exit    | code: u8 {
-  clear       | 0
-  bad_usage   | 2
-  bad_server  | 3
-  output_lost | 4
+table Exit       | code: u8 {
+  clear          | 0
+  needs_checking | 1
+  bad_usage      | 2
+  bad_server     | 3
+  output_lost    | 4
 }
 
 data Stop { exit: Exit, message: LogLine }
@@ -49,6 +55,17 @@ fn print(text: Str) {
   }
 }
 
+fn print_report(day: Date, phrases_file: Path) -> Exit {
+  list = phrases.parse(io.read_text(phrases_file)) catch e {
+    fail Stop { exit: :bad_usage, message: "can't use the list of phrases: {e}" }
+  }
+
+  town = fetch_town(day)
+  report = reports.write(town, surveys.survey(town, list))
+  print(report.text)
+  if report.needs_checking { :needs_checking } else { :clear }
+}
+
 fn print_text(day: Date, title: Text?) -> Exit {
   town = fetch_town(day)
   chosen = town.bylaws.filter(bylaw => title is none or title == bylaw.title)
@@ -57,12 +74,15 @@ fn print_text(day: Date, title: Text?) -> Exit {
   }
 
   print(chosen.map(bylaw => bylaw.full_text()).join("\n"))
-  :clear
+  flags = reports.flags(town, title)
+  for flag in flags { io.print_error("stamps: {flag}") }
+  if flags.is_empty() { :clear } else { :needs_checking }
 }
 
 fn run(options: Options) -> Exit {
   day = options.on else today_in_japan()
   match options.command {
+    :report(file) => print_report(day, file.path())
     :text(title) => print_text(day, title)
   }
 }

@@ -49,7 +49,13 @@ fn with_servers(story: fn()) {
     "BYLAWS_URL={peer_address("bylaws")}",
     "AMENDMENTS_URL={peer_address("amendments")}",
   ]
-  scenarios.run(main, autostart: false, settings: variables, story)
+  scenarios.run(
+    main,
+    autostart: false,
+    settings: variables,
+    files: [("phrases", "押印\n実印\n"), ("empty", "")],
+    story,
+  )
 }
 
 const hall_text = "{hall}\n\n第1条\n申請書に押印する。\n\n第2条\n前条の規定は、変更について準用する。\n\n第3条\n届書に押印する。\n"
@@ -65,6 +71,38 @@ test "text prints one bylaw or all of them, for today or a chosen day" {
   })
 }
 
+test "the report gives each requirement, and the amendments that shaped it" {
+  expected = """
+    SEALS STILL REQUIRED ON 2027-03-02: 1
+
+    みどり町公民館条例 第1条
+      says: 申請書に押印する。
+      amended: 2020-04-01 令和2年条例第7号: in 第1条, replace 「実印を押す」 with 「押印する」
+
+    TO CHECK BY HAND: 0
+
+    """
+  with_servers(() => {
+    expect run_command("report phrases --on 2027-03-02") == CommandResult { stdout: expected }
+  })
+}
+
+test "missing words are flagged by both commands, which exit with 1" {
+  Peers.amendments.push(json.encode(amendment("誤記", "2021-04-01", [
+    replacing("第1条", "捺印", "署名"),
+  ])))
+  flag = "not applied: 2021-04-01 誤記: in 第1条, replace 「捺印」 with 「署名」, but those words aren't there"
+  with_servers(() => {
+    expect run_command("text {hall}")
+      == CommandResult { exit_code: 1, stdout: hall_text, stderr: "stamps: {hall} 第1条: {flag}\n" }
+    expect run_command("text 図書館条例") == CommandResult { stdout: library_text }
+
+    ended = run_command("report phrases")
+    expect ended.exit_code == 1 and ended.stdout.contains("\n{hall} 第1条\n  {flag}\n")
+    expect run_command("report phrases --on 2021-03-31").exit_code == 0
+  })
+}
+
 test "the day changes at midnight in Japan" {
   with_servers(() => {
     wait(5h + 59m)
@@ -77,6 +115,8 @@ test "the day changes at midnight in Japan" {
 test "a mistake in the command or a setting exits with 2" {
   (command, message) = each(
     ("text 下水道条例", "no bylaw called"),
+    ("report missing", "no such file"),
+    ("report empty", "no seal phrases"),
     ("text --on 2027-02-30", "--on"),
     ("BYLAWS_URL= text", "BYLAWS_URL"),
     ("AMENDMENTS_URL=nowhere text", "AMENDMENTS_URL"),

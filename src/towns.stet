@@ -10,6 +10,22 @@ pub data Town {
   strays: List<Event>,       // The changes that found no clause to change or to flag.
 }
 
+// A clause, by its position and its bylaw's.
+pub data Place { bylaw: Size, clause: Size }
+
+pub fn Town.clause(self, place: Place) -> read Clause { @bylaws[place.bylaw].clauses[place.clause] }
+
+// Every clause, bylaw by bylaw and in the order of their numbers.
+pub fn Town.places(self) -> List<Place> {
+  var places = List<Place>()
+  for at, bylaw in @bylaws {
+    for clause in 0..bylaw.clauses.size { places.push(Place { bylaw: at, clause }) }
+  }
+
+  places.sort_by(place => (place.bylaw, @clause(place).label.number.sort_key()))
+  places
+}
+
 pub fn rebuild(originals: [Bylaw], published: [Amendment], day: Date) -> Town {
   claim result.applied == amendments.in_force(published, day)
   claim every bylaw in result.bylaws { bylaw.effective <= day }
