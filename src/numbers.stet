@@ -2,10 +2,11 @@
 import scan { Scanner }
 import unicode
 
-// An article or a form has its main number and then any branch numbers, so 第3条の2 is [3, 2].
+// A list holds the main number and then any branch numbers, so 第3条の2 is [3, 2].
 pub type Number =
   | article(List<Int>)
-  | other(Text)  // a heading such as 附則 or 別表
+  | other(Text)          // a heading such as 附則
+  | schedule(List<Int>)  // 別表
   | form(List<Int>)
 
 // Puts articles first and forms last, each by number. The other headings all tie.
@@ -13,9 +14,12 @@ pub fn Number.sort_key(self) -> (Int, List<Int>) {
   match self {
     :article(parts) => (0, parts)
     :other(_) => (1, [])
-    :form(parts) => (2, parts)
+    :schedule(parts) => (2, parts)
+    :form(parts) => (3, parts)
   }
 }
+
+pub fn Number.is_same_kind(self, other: Number) -> Bool { @sort_key().0 == other.sort_key().0 }
 
 // A number with the spelling that it was published in.
 pub data Label { written: Text, number: Number }
@@ -42,9 +46,11 @@ pub Label is FromText {
   }
 }
 
-// Reads the number of an article or a form. If there's none, the input stays where it was.
+// Reads the number of an article, a schedule or a form. If there's none, the input stays where it
+// was.
 pub fn eat_number(edit input: Scanner) -> Number? {
   if eat_counted(edit input, "第", "条") is some(parts) { return :article(parts) }
+  if input.eat("別表") { return :schedule(eat_counted(edit input, "第", "") else []) }
 
   var ahead = input
   is_appended = ahead.eat("別記") or ahead.eat("別紙")

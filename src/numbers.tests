@@ -6,6 +6,8 @@ test "a number is the same however it's spelled, and keeps its spelling" {
 
 expect Label("第千二百三十四条").number == :article([1234])
 expect Label("第百五条の三の十").number == :article([105, 3, 10])
+expect Label("別表第二").number == :schedule([2])
+expect Label("別表").number == :schedule([])
 
 test "forms are numbered in several styles" {
   expect Label(each("様式第2号", "様式第２", "第二号様式", "別記様式第2号", "別記第2号様式")).number
@@ -15,12 +17,14 @@ test "forms are numbered in several styles" {
 }
 
 test "any other heading stands for itself" {
-  heading = each("附則", "別表第1", "第条", "様式", "第3条の一部", "第99999999999999999999条")
+  heading = each("附則", "前文", "第条", "様式", "第3条の一部", "第99999999999999999999条")
   expect Label(heading).number == :other(heading)
 }
 
 test "numbers sort as a bylaw's clauses do" {
-  in_order = ["第2条", "第2条の2", "第2条の2の2", "第2条の10", "第10条", "附則", "様式第1号"]
+  in_order = [
+    "第2条", "第2条の2", "第2条の2の2", "第2条の10", "第10条", "附則", "別表第1", "様式第1号",
+  ]
   expect in_order.map(written => Label(written).number.sort_key()).is_sorted()
 }
 
