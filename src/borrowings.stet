@@ -64,10 +64,8 @@ fn next_marker(sentence: [u8], start: Size) -> (Size, Marker?) {
 fn borrowed(groups: [Group], marker: Marker?) -> List<Citation> {
   var chosen = List<Citation>()
   for group in groups {
-    is_borrowed = marker is not none and not is_subject(group)
-
-    // A clause that names a form has people fill it in, whatever the wording.
-    chosen.append(group.citations.filter(citation => is_borrowed or is_form(citation)))
+    borrowing = if is_subject(group) { none } else { marker }
+    chosen.append(group.citations.filter(citation => is_borrowed(citation, borrowing)))
   }
 
   if chosen.is_empty() and marker?.always_borrows == true {
@@ -77,7 +75,15 @@ fn borrowed(groups: [Group], marker: Marker?) -> List<Citation> {
   chosen
 }
 
-fn is_form(citation: Citation) -> Bool { citation.target is :span(:numbered(:form(_)), _) }
+fn is_borrowed(citation: Citation, marker: Marker?) -> Bool {
+  match citation.target {
+    // A clause that names a form has people fill it in, whatever the wording.
+    :span(:numbered(:form(_)), _) => true
+    // この条例の定めるところによる only says what the bylaw is about.
+    :whole_bylaw if citation.source is none => marker?.always_borrows == true
+    else => marker is not none
+  }
+}
 
 // In 第3条の規定は、第7条の届出について準用する, article 7 is what the procedure is borrowed for.
 fn is_subject(group: Group) -> Bool {
