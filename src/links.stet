@@ -6,7 +6,7 @@ import ./numbers { Number }
 import ./titles { Titles }
 import ./towns { Place, Town }
 
-pub type Reason = unknown_bylaw | unknown_clause
+pub type Reason = unknown_bylaw | unknown_clause | reworded
 
 // A sentence that a person has to read.
 pub data Doubt { reason: Reason, sentence: Text }
@@ -26,7 +26,7 @@ pub fn follow(town: Town, titles: Titles, citing: Place) -> Links {
     here = if bylaw == citing.bylaw { citing.clause } else { none }
     lenders = Contents(town.bylaws[bylaw]).select(borrowing.citation.target, here)
     for clause in lenders {
-      if clause != here { links.lenders.push(Place { bylaw, clause }) }
+      if clause != here { links.lenders.push_unique(Place { bylaw, clause }) }
     }
 
     if lenders.is_empty() {

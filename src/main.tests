@@ -73,10 +73,16 @@ test "text prints one bylaw or all of them, for today or a chosen day" {
 
 test "the report gives each requirement, and the amendments that shaped it" {
   expected = """
-    SEALS STILL REQUIRED ON 2027-03-02: 1
+    SEALS STILL REQUIRED ON 2027-03-02: 2
 
     みどり町公民館条例 第1条
       says: 申請書に押印する。
+      amended: 2020-04-01 令和2年条例第7号: in 第1条, replace 「実印を押す」 with 「押印する」
+
+    みどり町公民館条例 第2条
+      borrows: 第1条
+        which says: 申請書に押印する。
+      amended: 2020-04-01 令和2年条例第7号: insert 第2条
       amended: 2020-04-01 令和2年条例第7号: in 第1条, replace 「実印を押す」 with 「押印する」
 
     TO CHECK BY HAND: 0

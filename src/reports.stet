@@ -2,6 +2,8 @@
 import printf
 import ./amendments { Change }
 import ./bylaws { Event, Problem }
+import ./chains
+import ./links { Reason }
 import ./surveys { Finding }
 import ./towns { Place, Town }
 
@@ -9,13 +11,13 @@ pub data Report { text: Text, needs_checking: Bool }
 
 pub fn write(town: Town, findings: [Finding]) -> Report {
   var required = List<Text>(), doubtful = List<Text>()
-  for finding in findings {
+  for at, finding in findings {
     if finding.needs_seal {
-      required.push(entry(heading(town, finding.place), requirement_lines(town, finding)))
+      required.push(entry(heading(town, finding.place), requirement_lines(town, findings, at)))
     }
 
     if finding.is_in_doubt {
-      doubtful.push(entry(heading(town, finding.place), doubt_lines(town, finding)))
+      doubtful.push(entry(heading(town, finding.place), doubt_lines(town, findings, at)))
     }
   }
 
@@ -48,17 +50,58 @@ pub fn flags(town: Town, title: Text?) -> List<Text> {
   lines.map(line => printable(line))
 }
 
-fn requirement_lines(town: Town, finding: Finding) -> List<Text> {
-  var lines = finding.demands.map(line => "says: {line}")
-  for event in town.clause(finding.place).history {
-    if event.problem is none { lines.push(describe(town, event)) }
+// Where the clause's seals come from, and the amendments to every clause on the way there.
+fn requirement_lines(town: Town, findings: [Finding], start: Size) -> List<Text> {
+  citing = findings[start].place
+  var lines = List<Text>(), events = List<Event>()
+  for chain in chains.from(
+    start,
+    at => findings[at].lenders.filter(lender => findings[lender].needs_seal),
+  ) {
+    source = findings[chain[chain.size - 1]]
+    events.append(town.clause(source.place).history.filter(event => event.problem is none))
+    if chain.size == 1 {
+      lines.append(source.demands.map(line => "says: {line}"))
+    } else if not source.demands.is_empty() {
+      route = chain[1..].map(at => name_from(citing, town, findings[at].place))
+      lines.push("borrows: {route.join(" → ")}")
+      lines.append(source.demands.map(line => "  which says: {line}"))
+    }
   }
 
-  if finding.is_in_doubt { lines.push("in doubt: see TO CHECK BY HAND") }
+  events.sort_by(event => event.step)
+  for event in events {
+    title = event.change.bylaw()
+    lines.push(
+      describe(town, event)
+        + if title == town.bylaws[citing.bylaw].title { "" } else { " ({title})" }
+    )
+  }
+
+  if findings[start].is_in_doubt { lines.push("in doubt: see TO CHECK BY HAND") }
   lines
 }
 
-fn doubt_lines(town: Town, finding: Finding) -> List<Text> { failed_changes(town, finding.place) }
+fn doubt_lines(town: Town, findings: [Finding], at: Size) -> List<Text> {
+  finding = findings[at]
+  var lines = failed_changes(town, finding.place)
+  for doubt in finding.doubts { lines.push("{warning(doubt.reason)}: {doubt.sentence}") }
+  for lender in finding.lenders {
+    if findings[lender].is_in_doubt {
+      lines.push(
+        "borrows a clause in doubt: {name_from(finding.place, town, findings[lender].place)}"
+      )
+    }
+  }
+
+  lines
+}
+
+table warning(reason: Reason) -> Str {
+  :unknown_bylaw  => "borrows from outside the bylaws in force"
+  :unknown_clause => "can't find what this borrows"
+  :reworded       => "rewords a seal phrase"
+}
 
 fn failed_changes(town: Town, place: Place) -> List<Text> {
   town.clause(place).history
@@ -91,6 +134,12 @@ table explain(problem: Problem) -> Str {
 fn heading(town: Town, place: Place) -> Text {
   clause = town.clause(place)
   "{town.bylaws[place.bylaw].title} {clause.label}{clause.caption() else ""}"
+}
+
+// Leaves out the title within the citing clause's own bylaw.
+fn name_from(citing: Place, town: Town, place: Place) -> Text {
+  label = town.clause(place).label
+  if place.bylaw == citing.bylaw { "{label}" } else { "{town.bylaws[place.bylaw].title} {label}" }
 }
 
 fn stray_heading(stray: Event) -> Text { "{stray.change.bylaw()} {stray.change.clause()}" }

@@ -56,3 +56,65 @@ test "control characters don't reach the terminal" {
   expect report.text.contains("says: 押印\u{fffd}[2K 乙\n")
   expect report.text.contains("「乙⏎丙」")
 }
+
+test "a borrowed seal is traced to its source, with the amendments along the way" {
+  originals = [
+    bylaw([
+      ("第1条", "次条及び第3条の規定を準用する。"),
+      ("第2条", "印鑑条例第1条の例による。"),
+      ("第3条", "百円"),
+    ]),
+    bylaw([("第1条", "申請書を出す。")], "印鑑条例"),
+  ]
+  changes = [
+    replacing("第1条", "申請書", "申請書（様式第1号）", "印鑑条例"),
+    inserting("様式第1号", "住所\n氏名 ㊞", "印鑑条例"),
+    replacing("第3条", "百円", "二百円"),
+  ]
+  start = """
+    SEALS STILL REQUIRED ON 2021-01-01: 4
+
+    みどり町公民館条例 第1条
+      borrows: 第2条 → 印鑑条例 第1条 → 印鑑条例 様式第1号
+        which says: 氏名 ㊞
+      amended: 2020-04-01 改正: in 第1条, replace 「申請書」 with 「申請書（様式第1号）」 (印鑑条例)
+      amended: 2020-04-01 改正: insert 様式第1号 (印鑑条例)
+
+    みどり町公民館条例 第2条
+    """
+  expect report_on(originals, changes).text.first_bytes(start.size) == start
+}
+
+test "retiring a seal retires it for those who borrow it, even in a circle" {
+  originals = [bylaw([("第1条", "押印する。次条の例による。"), ("第2条", "前条の例による。")])]
+  expect report_on(originals).text.starts_with("SEALS STILL REQUIRED ON 2021-01-01: 2\n")
+  expect report_on(originals, [replacing("第1条", "押印", "署名")]) == report_on([])
+}
+
+test "a borrowing that can't be followed is flagged, and so are those who rely on it" {
+  originals = [
+    bylaw([("第1条", "戸籍法第29条の例による。"), ("第2条", "前条及び第9条の例による。")]),
+  ]
+  text = """
+    SEALS STILL REQUIRED ON 2021-01-01: 0
+
+    TO CHECK BY HAND: 2
+
+    みどり町公民館条例 第1条
+      borrows from outside the bylaws in force: 戸籍法第29条の例による。
+
+    みどり町公民館条例 第2条
+      can't find what this borrows: 前条及び第9条の例による。
+      borrows a clause in doubt: 第1条
+
+    """
+  expect report_on(originals) == Report { text, needs_checking: true }
+}
+
+test "a borrowing that rewords a seal is both reported and flagged" {
+  rewording =
+    "前条の規定を準用する。この場合において、同条中「押印」とあるのは「署名」と読み替える。"
+  report = report_on([bylaw([("第1条", "押印する。"), ("第2条", rewording)])])
+  expect report.text.starts_with("SEALS STILL REQUIRED ON 2021-01-01: 2\n")
+  expect report.text.ends_with("BY HAND: 1\n\n{hall} 第2条\n  rewords a seal phrase: {rewording}\n")
+}
