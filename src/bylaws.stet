@@ -21,6 +21,20 @@ pub Clause is Json {
 
 pub fn Clause.is_flagged(self) -> Bool { @history.any(event => event.problem is not none) }
 
+// The number that the clause had when `steps` amendments had applied, if it was there by then.
+pub fn Clause.number_after(self, steps: Size) -> Number? {
+  for event in @history {
+    if event.step < steps or event.problem is not none { continue }
+    match event.change {
+      :insert(_) => return none
+      :renumber(renumbering) => return renumbering.clause.number
+      :replace(_) => {}
+    }
+  }
+
+  @label.number
+}
+
 // An article's first line may say in parentheses what it's about, as in （使用の申請）.
 pub fn Clause.caption(self) -> Str? {
   line = unicode.trim(@text.cut('\n').0)

@@ -11,6 +11,10 @@ pub type Target =
   | whole_bylaw
   | unknown  // such as a chapter, since the servers don't say which articles it has
 
+pub fn Target.ends(self) -> List<Spot> {
+  if self is :span(first, last) { [first, last] } else { [] }
+}
+
 pub data Citation {
   // Text that ends with the name of another bylaw or law. Only the list of titles can tell where
   // that name starts.

@@ -1,12 +1,13 @@
 // Follows a clause's borrowings to the clauses that they name.
+import ./amendments { Change }
 import ./borrowings
 import ./bylaws { Bylaw }
-import ./citations { Spot, Target }
+import ./citations { Citation, Spot, Target }
 import ./numbers { Number }
 import ./titles { Titles }
 import ./towns { Place, Town }
 
-pub type Reason = unknown_bylaw | unknown_clause | reworded
+pub type Reason = unknown_bylaw | unknown_clause | moved | reworded
 
 // A sentence that a person has to read.
 pub data Doubt { reason: Reason, sentence: Text }
@@ -16,7 +17,7 @@ pub data Links { lenders: List<Place> = [], doubts: List<Doubt> = [] }
 pub fn follow(town: Town, titles: Titles, citing: Place) -> Links {
   var links = Links {}
   for borrowing in borrowings.find(town.clause(citing).text) {
-    source = borrowing.citation.source
+    Citation { source, target } = borrowing.citation
     named = if source is some(name) { titles.find(name, citing.bylaw) } else { citing.bylaw }
     bylaw = named else {
       links.doubts.push_unique(Doubt { reason: :unknown_bylaw, sentence: borrowing.sentence })
@@ -24,26 +25,69 @@ pub fn follow(town: Town, titles: Titles, citing: Place) -> Links {
     }
 
     here = if bylaw == citing.bylaw { citing.clause } else { none }
-    lenders = Contents(town.bylaws[bylaw]).select(borrowing.citation.target, here)
+    lenders = Contents(town.bylaws[bylaw], town.applied.size).select(target, here)
     for clause in lenders {
       if clause != here { links.lenders.push_unique(Place { bylaw, clause }) }
     }
 
     if lenders.is_empty() {
       links.doubts.push_unique(Doubt { reason: :unknown_clause, sentence: borrowing.sentence })
+    } else if target.ends().any(spot => has_moved(town, citing, bylaw, spot)) {
+      links.doubts.push_unique(Doubt { reason: :moved, sentence: borrowing.sentence })
     }
   }
 
   links
 }
 
+// An amendment that moves clauses should also mend the citations of them. If it didn't, a citation
+// now names another clause than it did when it was written.
+fn has_moved(town: Town, citing: Place, bylaw: Size, spot: Spot) -> Bool {
+  here = if bylaw == citing.bylaw { citing.clause } else { none }
+  then = Contents(town.bylaws[bylaw], steps_when_written(town, citing, bylaw, spot))
+  now = Contents(town.bylaws[bylaw], town.applied.size)
+  then.clause_at(spot, here) is some(meant) and now.clause_at(spot, here) != meant
+}
+
+fn steps_when_written(town: Town, citing: Place, bylaw: Size, spot: Spot) -> Size {
+  history = town.clause(citing).history
+  if history.last_where(event => event.problem is none and writes(event.change, spot))
+      is some(event) {
+    return event.step + 1
+  }
+
+  // An original text cites itself as it was enacted, and another bylaw as that stood at the time.
+  enacted = town.bylaws[citing.bylaw].effective
+  if bylaw == citing.bylaw {
+    0
+  } else {
+    town.applied.partition_point(amendment => amendment.effective < enacted)
+  }
+}
+
+fn writes(change: Change, spot: Spot) -> Bool {
+  match change {
+    :insert(_) => true
+    :renumber(_) => false
+    :replace(replacement) => {
+      var reader = citations.Reader()
+      reader.groups(replacement.by)
+        .any(group => group.citations.any(citation => citation.target.ends().has(spot)))
+    }
+  }
+}
+
 // A bylaw's table of contents, in the order of the numbers.
 type Contents { rows: List<Row> }
 data Row { number: Number, clause: Size }
 
-fn Contents.new(bylaw: Bylaw) -> Contents {
+// As it stood when `steps` amendments had applied.
+fn Contents.new(bylaw: Bylaw, steps: Size) -> Contents {
   var rows = List<Row>()
-  for at, clause in bylaw.clauses { rows.push(Row { number: clause.label.number, clause: at }) }
+  for at, clause in bylaw.clauses {
+    if clause.number_after(steps) is some(number) { rows.push(Row { number, clause: at }) }
+  }
+
   rows.sort_by(row => row.number.sort_key())
   Contents { rows }
 }
@@ -59,6 +103,10 @@ fn Contents.select(self, target: Target, here: Size?) -> List<Size> {
       if start <= end { @rows[start..end + 1].map(row => row.clause) } else { [] }
     }
   }
+}
+
+fn Contents.clause_at(self, spot: Spot, here: Size?) -> Size? {
+  @rows[try @row_of(spot, here)].clause
 }
 
 fn Contents.row_of(self, spot: Spot, here: Size?) -> Int? {

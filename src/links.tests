@@ -1,4 +1,4 @@
-import ./samples { bylaw, date }
+import ./samples { amendment, bylaw, date, inserting, renumbering, replacing }
 
 // What the first bylaw's first clause borrows, and then the reasons to doubt that.
 fn followed(town: Town) -> Text {
@@ -79,4 +79,37 @@ test "nor is a clause that can't be placed" {
   )
   expect from_article_3("{cited}の規定を準用する。") == "unknown_clause"
   expect from_article_3("{cited}の規定と第2条の規定を準用する。") == "第2条 unknown_clause"
+}
+
+// Each change is an amendment of its own.
+fn after_changes(text: Str, changes: [Change], effective: Str = "2020-04-01") -> Text {
+  published = changes.map(change => amendment("改正", effective, [change]))
+  followed(towns.rebuild(originals_with_article_3(text), published, date("2021-01-01")))
+}
+
+test "a citation that a renumbering left behind is followed as written, and doubted until it's mended" {
+  text = "第2条の例による。"
+  shift: List<Change> = [renumbering("第2条", "第4条"), inserting("第2条", "")]
+  expect after_changes(text, shift[..1]) == "unknown_clause"
+  expect after_changes(text, shift) == "第2条 moved"
+  expect after_changes(text, shift + [replacing("第3条", "の例", "の規定の例")]) == "第2条 moved"
+  expect after_changes(text, shift + [replacing("第3条", "第2条", "第4条")]) == "第4条"
+}
+
+test "前条 is doubted when a clause comes between, but not when both move together" {
+  text = "前条の例による。"
+  expect after_changes(text, [inserting("第2条の3", "")]) == "第2条の3 moved"
+  expect after_changes(text, [renumbering("第3条", "第4条"), renumbering("第2条の2", "第3条")])
+    == "第3条"
+}
+
+test "a range takes in a clause that's inserted within it" {
+  expect after_changes("第1条から第2条までの例による。", [inserting("第1条の2", "")])
+    == "第1条 第1条の2 第2条"
+}
+
+test "another bylaw's renumbering only counts if it came after the citing bylaw" {
+  shift = [renumbering("第2条", "第3条", "印鑑条例"), inserting("第2条", "", "印鑑条例")]
+  expect after_changes("条例第2条の例による。", shift) == "印鑑条例第2条 moved"
+  expect after_changes("条例第2条の例による。", shift, effective: "1990-03-31") == "印鑑条例第2条"
 }

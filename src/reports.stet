@@ -100,6 +100,7 @@ fn doubt_lines(town: Town, findings: [Finding], at: Size) -> List<Text> {
 table warning(reason: Reason) -> Str {
   :unknown_bylaw  => "borrows from outside the bylaws in force"
   :unknown_clause => "can't find what this borrows"
+  :moved          => "cites another clause than when it was written"
   :reworded       => "rewords a seal phrase"
 }
 
