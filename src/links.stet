@@ -14,25 +14,32 @@ pub data Doubt { reason: Reason, sentence: Text }
 
 pub data Links { lenders: List<Place> = [], doubts: List<Doubt> = [] }
 
-pub fn follow(town: Town, titles: Titles, citing: Place) -> Links {
+// It keeps each table of contents that it works out, by bylaw and by count of amendments.
+pub type Follower { town: read Town, titles: Titles, contents: Map<(Size, Size), Contents> }
+
+pub fn Follower.new(town: Town) -> Follower {
+  Follower { town, titles: Titles(town.bylaws), contents: Map() }
+}
+
+pub fn Follower.follow(edit self, citing: Place) -> Links {
   var links = Links {}
-  for borrowing in borrowings.find(town.clause(citing).text) {
+  for borrowing in borrowings.find(@town.clause(citing).text) {
     Citation { source, target } = borrowing.citation
-    named = if source is some(name) { titles.find(name, citing.bylaw) } else { citing.bylaw }
+    named = if source is some(name) { @titles.find(name, citing.bylaw) } else { citing.bylaw }
     bylaw = named else {
       links.doubts.push_unique(Doubt { reason: :unknown_bylaw, sentence: borrowing.sentence })
       continue
     }
 
     here = if bylaw == citing.bylaw { citing.clause } else { none }
-    lenders = Contents(town.bylaws[bylaw], town.applied.size).select(target, here)
+    lenders = @select(bylaw, @town.applied.size, target, here)
     for clause in lenders {
       if clause != here { links.lenders.push_unique(Place { bylaw, clause }) }
     }
 
     if lenders.is_empty() {
       links.doubts.push_unique(Doubt { reason: :unknown_clause, sentence: borrowing.sentence })
-    } else if target.ends().any(spot => has_moved(town, citing, bylaw, spot)) {
+    } else if target.ends().any(spot => @has_moved(citing, bylaw, spot, here)) {
       links.doubts.push_unique(Doubt { reason: :moved, sentence: borrowing.sentence })
     }
   }
@@ -40,13 +47,18 @@ pub fn follow(town: Town, titles: Titles, citing: Place) -> Links {
   links
 }
 
+fn Follower.select(edit self, bylaw: Size, steps: Size, target: Target, here: Size?) -> List<Size> {
+  @contents
+    .get_or_insert_by((bylaw, steps), () => Contents(@town.bylaws[bylaw], steps))
+    .select(target, here)
+}
+
 // An amendment that moves clauses should also mend the citations of them. If it didn't, a citation
 // now names another clause than it did when it was written.
-fn has_moved(town: Town, citing: Place, bylaw: Size, spot: Spot) -> Bool {
-  here = if bylaw == citing.bylaw { citing.clause } else { none }
-  then = Contents(town.bylaws[bylaw], steps_when_written(town, citing, bylaw, spot))
-  now = Contents(town.bylaws[bylaw], town.applied.size)
-  then.clause_at(spot, here) is some(meant) and now.clause_at(spot, here) != meant
+fn Follower.has_moved(edit self, citing: Place, bylaw: Size, spot: Spot, here: Size?) -> Bool {
+  target = Target.span(spot, spot)
+  meant = @select(bylaw, steps_when_written(@town, citing, bylaw, spot), target, here)
+  not meant.is_empty() and meant != @select(bylaw, @town.applied.size, target, here)
 }
 
 fn steps_when_written(town: Town, citing: Place, bylaw: Size, spot: Spot) -> Size {
@@ -103,10 +115,6 @@ fn Contents.select(self, target: Target, here: Size?) -> List<Size> {
       if start <= end { @rows[start..end + 1].map(row => row.clause) } else { [] }
     }
   }
-}
-
-fn Contents.clause_at(self, spot: Spot, here: Size?) -> Size? {
-  @rows[try @row_of(spot, here)].clause
 }
 
 fn Contents.row_of(self, spot: Spot, here: Size?) -> Int? {

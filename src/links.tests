@@ -2,7 +2,8 @@ import ./samples { amendment, bylaw, date, inserting, renumbering, replacing }
 
 // What the first bylaw's first clause borrows, and then the reasons to doubt that.
 fn followed(town: Town) -> Text {
-  found = follow(town, Titles(town.bylaws), Place { bylaw: 0, clause: 0 })
+  var follower = Follower(town)
+  found = follower.follow(Place { bylaw: 0, clause: 0 })
   lenders = found.lenders.map(place => {
     "{if place.bylaw == 0 { "" } else { town.bylaws[place.bylaw].title[..] }}{town.clause(place).label}"
   })

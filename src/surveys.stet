@@ -2,7 +2,6 @@
 import ./chains
 import ./links { Doubt }
 import ./phrases { Phrases }
-import ./titles { Titles }
 import ./towns { Place, Town }
 
 pub data Finding {
@@ -19,7 +18,7 @@ pub fn survey(town: Town, list: Phrases) -> List<Finding> { inherit(examine(town
 
 // Judges each clause by its own words and history.
 fn examine(town: Town, list: Phrases) -> List<Finding> {
-  titles = Titles(town.bylaws)
+  var follower = links.Follower(town)
   places = town.places()
   var positions = Map<Place, Size>()
   for at, place in places { positions[place] = at }
@@ -27,7 +26,7 @@ fn examine(town: Town, list: Phrases) -> List<Finding> {
   places.map(place => {
     clause = town.clause(place)
     demands = list.demanding_lines(clause.text)
-    found = links.follow(town, titles, place)
+    found = follower.follow(place)
 
     // 「押印」とあるのは「署名」と読み替える may take a seal away from a borrowed procedure, or add
     // one.
