@@ -130,7 +130,9 @@ const conjunctions: List<Text> = [
 const range_words: List<Text> = ["から", "ないし", "乃至", "〜", "～"]
 
 const list_words: List<Text> =
-  conjunctions + range_words + ["まで", "本文", "ただし書", "前段", "後段", "各号"]
+  conjunctions + range_words + ["まで", "本文", "ただし書", "前段", "後段", "各号", "の表"]
+
+const subitems: List<Text> = "アイウエオカキクケコロハニホヘト".char_list().map(c => "{c}")
 
 const after_whole_law: List<Text> =
   conjunctions + ["の規定", "の例", "を準用", "に準", "の定めるところ", "に定めるところ"]
@@ -181,19 +183,21 @@ fn comes_next(take input: Scanner, words: [Text]) -> Bool { eat_any(edit input, 
 
 fn joins_list(gap: Str) -> Bool {
   var input = scan.new(unicode.trim(gap))
-  while eat_any(edit input, list_words) {}
+  while eat_any(edit input, list_words) or eat_any(edit input, subitems) {}
   input.is_at_end()
 }
 
-// Returns the text up to the end of the name that a citation follows, if it follows one. Any kanji
-// counts as a name, so that 地方自治法第3条 is never taken for this bylaw's article 3.
+// Returns the text up to the end of the name that a citation follows, if it follows one. Any noun
+// counts as a name, so that 附則第3条 is never taken for this bylaw's article 3.
 fn name_ending(gap: Str) -> Str? {
   for link in ["", "の", "中", "に定める", "で定める", "に規定する"] {
     name = (unicode.trim(gap).strip_suffix(link) else continue).trim_suffix("」")
     if law_kinds.any(kind => name.ends_with(kind)) { return name }
   }
 
-  if last_word(gap).is_empty() { none } else { gap }
+  var before = gap
+  last = try before.next_back()
+  if last == '」' or unicode.script(last) is :han | :katakana { gap } else { none }
 }
 
 // The run of kanji that the text ends with.

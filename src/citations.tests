@@ -47,6 +47,9 @@ test "a name covers the list that follows it, and no more" {
   expect cited("条例第3条及び様式第1号") == "条例:3 form[1]"
   expect cited(each("印鑑条例第3条", "印鑑条例の第3条", "印鑑条例 第3条")) == "印鑑条例:3"
   expect cited("「印鑑条例」第3条") == "「印鑑条例:3"
+  expect cited("条例第3条第1号ア及びイ、第4条の表並びに第5条") == "条例:3 条例:4 条例:5"
+  expect cited("ガイドライン第3条") == "ガイドライン:3"
+  expect cited("「まちのきまり」第3条") == "「まちのきまり」:3"
   expect cited("附則第2条") == "附則:2"
 }
 
