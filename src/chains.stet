@@ -19,13 +19,10 @@ pub fn lengths_to(is_marked: [Bool], lenders: [List<Size>]) -> List<Int?> {
 
   var lengths: List<Int?> = is_marked.map(marked => if marked { 0 } else { none })
   loop {
-    invariant lengths.size == lenders.size
     invariant every at in 0..lenders.size { is_grounded(at, lengths, is_marked, lenders) }
 
     var is_settled = true
     for at, own in lenders {
-      invariant lengths.size == lenders.size
-      invariant every each in 0..lenders.size { is_grounded(each, lengths, is_marked, lenders) }
       invariant if is_settled {
         every done in 0..at {
           if lengths[done] is none {

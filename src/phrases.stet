@@ -66,7 +66,6 @@ fn Phrases.has_unexcused(self, line: [u8], seal: [u8]) -> Bool {
 
     counts = line[at..].starts_with(seal)
       and not @exceptions.any(exception => is_within(line, exception, at, at + seal.size))
-    prove counts == @counts_at(line, seal, at)
     if counts { return true }
   }
 

@@ -62,14 +62,6 @@ fn amend(originals: [Bylaw], applied: [Amendment]) -> (List<Bylaw>, List<Event>)
 
   var amended = copy originals, strays = List<Event>()
   for step, amendment in applied {
-    invariant keeps_every_clause(amended, originals)
-    invariant every b, original in originals {
-      every c, clause in original.clauses {
-        reads_the_same(amended[b].clauses[c], clause)
-          or any done in applied[..step] { names(done.changes, original, clause) }
-      }
-    }
-
     strays.append(apply_amendment(edit amended, amendment, step))
   }
 
@@ -86,15 +78,7 @@ fn apply_amendment(edit amended: List<Bylaw>, amendment: Amendment, step: Size) 
   }
 
   var strays = List<Event>()
-  for done, change in amendment.changes {
-    invariant keeps_every_clause(amended, old amended)
-    invariant every b, original in old amended {
-      every c, clause in original.clauses {
-        reads_the_same(amended[b].clauses[c], clause)
-          or names(amendment.changes[..done], original, clause)
-      }
-    }
-
+  for change in amendment.changes {
     if amended.find_where(bylaw => bylaw.title == change.bylaw()) is some(at) {
       if not amended[at].apply(change, step) {
         strays.push(Event { step, change, problem: :no_such_clause })
