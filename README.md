@@ -83,8 +83,9 @@ NOTES.md says what counts as borrowing, and what gets flagged.
   for byte. An insertion or a renumbering never changes the text of a clause that was there.
 - No two clauses of a bylaw have the same number. What a server sends is checked for that as it's read.
 - A line counts as demanding a seal exactly when it has a listed phrase outside every exception.
-- Given which clauses borrow from which, a clause needs a seal exactly when a chain of borrowings
-  leads to one that demands it. Doubts are passed on in the same way.
+- Given which clauses borrow from which, a clause needs a seal exactly when it demands one or borrows
+  from a clause that needs one. Doubts are passed on in the same way. The search behind this never
+  makes up a chain, even where clauses borrow from each other in a circle.
 
 ## What's only tested
 - Reading the Japanese: clause numbers, citations, which of them borrow, which clause each means, and
